@@ -21,3 +21,13 @@ Every call is a GET with `Authorization: Bearer TOKEN`. Each list comes a page a
 | /pledges | **id**, **contact_id**, **date**, **amount**, installment (an amount), canceled (true or false) |
 
 A gift's `payer_id` is the contact whose money arrived, and is left out for an anonymous gift. `credited_ids` lists the other contacts behind it, such as the employee whose gift was matched. `donation_id` says that the gift is a copy of that online donation. `payout` marks the giving service's lump transfer to the bank, which isn't a gift.
+
+## The giving service
+| List | Fields |
+|-|-|
+| /supporters | **id**, **name**, **declined_appeals**, email, address, contact_id, merged_into, organization (true or false) |
+| /donations | **id**, **date**, **amount**, **status** (`settled`, `pending` or `failed`), refunded (an amount), via, payer_id, credited_ids, page_id, plan_id, pledge_id |
+| /plans | **id**, **supporter_id**, **amount** (each month), **status** (`active`, `paused` or `canceled`), pledge_id |
+| /pages | **id**, **owner_id** |
+
+`payer_id`, `credited_ids` and `owner_id` name supporters. `contact_id` and `pledge_id` name records in the donor database.

@@ -1,13 +1,14 @@
 // who-gave
 //
-// Reads a charity's donor database, and says how much it holds.
+// Reads a charity's donor database and its online giving service, and says how much they hold.
 import cli
 import io
 import system
 import ./donor_db { DonorDb }
+import ./giving { Giving }
 import ./records { Snapshot }
 
-// Reads the donor database.
+// Reads the donor database and the giving service.
 data Options is cli.Cli {}
 
 // Why a run stopped, in words for the user.
@@ -20,17 +21,30 @@ table Cause   | exit_code: u8 {
 
 // Each list is read before those that it refers to, so a record that's added during the run can't
 // leave a reference dangling.
-fn read_snapshot(database: DonorDb) -> Snapshot {
-  entries = database.gifts()
+fn read_snapshot(database: DonorDb, online: Giving) -> Snapshot {
+  gifts = database.gifts()
+  donations = online.donations()
+  plans = online.plans()
+  pages = online.pages()
   pledges = database.pledges()
+  supporters = online.supporters()
   contacts = database.contacts()
   households = database.households()
-  Snapshot { parties: households + contacts, entries, pledges }
+  Snapshot {
+    parties: households + contacts + supporters,
+    entries: gifts + donations,
+    pledges,
+    plans,
+    pages,
+  }
 }
 
 fn run(_options: Options) {
-  database = DonorDb.from_env() catch e { fail Failure { cause: :bad_setting, message: "{e}" } }
-  snapshot = read_snapshot(database) catch e {
+  (database, online) = (DonorDb.from_env(), Giving.from_env()) catch e {
+    fail Failure { cause: :bad_setting, message: "{e}" }
+  }
+
+  snapshot = read_snapshot(database, online) catch e {
     fail Failure { cause: :unreadable, message: e.message }
   }
 

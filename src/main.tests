@@ -43,6 +43,8 @@ fn with_servers(scene: fn()) {
   variables: [Str] = [
     "DONOR_DB_URL={peer_address("database")}",
     "DONOR_DB_TOKEN=placeholder-database",
+    "GIVING_URL={peer_address("giving")}",
+    "GIVING_TOKEN=placeholder-giving",
   ]
   scenarios.run(main, autostart: false, settings: variables, scene)
 }
@@ -84,9 +86,18 @@ test "a record that changes between pages stops the run" {
   })
 }
 
-test "a contact has to say whether they declined" {
+test "the giving service is read too" {
   with_servers(() => {
-    Peers.add("contacts", [`{"id": "c1", "name": "Ann"}`])
+    Peers.add("supporters", [`{"id": "s1", "name": "Ann", "declined_appeals": false}`])
+    Peers.add("donations", [`{"id": "d1", "date": "2027-01-05", "amount": 9, "status": "settled"}`])
+    expect run_tool().stdout.contains("1 donor records and 1 gift records")
+  })
+}
+
+test "every donor record has to say whether they declined" {
+  list = each("households", "contacts", "supporters")
+  with_servers(() => {
+    Peers.add(list, [`{"id": "1", "name": "Ann"}`])
     expect_refusal(3, "declined_appeals")
   })
 }
@@ -119,9 +130,10 @@ test "a list that has no clear end stops the run" {
 }
 
 test "a server that refuses stops the run" {
+  peer = each("database", "giving")
   status = each(401, 404, 503)
   with_servers(() => {
-    set_peer("database", :status(status))
+    set_peer(peer, :status(status))
     expect_refusal(3, "{status}")
   })
 }

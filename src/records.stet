@@ -41,6 +41,7 @@ pub type Via = direct | payroll | family_fund | employer_match
 pub Via is Json
 
 pub type Status = settled | pending | failed
+pub Status is Json
 
 // One server's record of a gift. A gift may have several.
 pub data Entry {
@@ -69,6 +70,7 @@ pub data Pledge {
 }
 
 pub type PlanStatus = active | paused | canceled
+pub PlanStatus is Json
 
 // A standing instruction to the giving service to take an amount each month.
 pub data Plan { key: Key, supporter: Key, amount: Amount, status: PlanStatus, pledge: Key? = none }
