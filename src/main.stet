@@ -3,7 +3,8 @@
 // Reads a charity's donor database and its online giving service, and says how much they hold.
 import cli
 import io
-import system
+import printf
+import ./directory { Directory }
 import ./donor_db { DonorDb }
 import ./giving { Giving }
 import ./records { Snapshot }
@@ -12,9 +13,10 @@ import ./records { Snapshot }
 data Options is cli.Cli {}
 
 // Why a run stopped, in words for the user.
-data Failure { cause: Cause, message: Text }
+data Failure { cause: Cause, messages: List<Text> }
 
 table Cause   | exit_code: u8 {
+  bad_records | 1
   bad_setting | 2
   unreadable  | 3
 }
@@ -41,22 +43,29 @@ fn read_snapshot(database: DonorDb, online: Giving) -> Snapshot {
 
 fn run(_options: Options) {
   (database, online) = (DonorDb.from_env(), Giving.from_env()) catch e {
-    fail Failure { cause: :bad_setting, message: "{e}" }
+    fail Failure { cause: :bad_setting, messages: ["{e}"] }
   }
 
   snapshot = read_snapshot(database, online) catch e {
-    fail Failure { cause: :unreadable, message: e.message }
+    fail Failure { cause: :unreadable, messages: [e.message] }
   }
 
-  Console.print(
-    "Read {snapshot.parties.size} donor records and {snapshot.entries.size} gift records."
-  )
+  donors = Directory(snapshot.parties) catch e {
+    fail Failure { cause: :bad_records, messages: e.problems }
+  }
+
+  households = Set.of(donors.homes).size
+  Console.print("Read {households} households and {snapshot.entries.size} gift records.")
 }
 
 fn main() -> u8 {
   options = cli.read<Options>("who-gave") catch e { return cli.report(e) }
   run(options) catch failure {
-    return io.report(failure.cause.exit_code, "who-gave: {system.unquoted_line(failure.message)}")
+    for message in failure.messages {
+      io.print_error("who-gave: {printf.replace_control_chars(message)}")
+    }
+
+    return failure.cause.exit_code
   }
 
   0

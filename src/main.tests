@@ -90,7 +90,7 @@ test "the giving service is read too" {
   with_servers(() => {
     Peers.add("supporters", [`{"id": "s1", "name": "Ann", "declined_appeals": false}`])
     Peers.add("donations", [`{"id": "d1", "date": "2027-01-05", "amount": 9, "status": "settled"}`])
-    expect run_tool().stdout.contains("1 donor records and 1 gift records")
+    expect run_tool().stdout.contains("1 households and 1 gift records")
   })
 }
 
@@ -140,4 +140,13 @@ test "a server that refuses stops the run" {
 
 test "a missing setting is named" {
   scenarios.run(main, autostart: false, () => expect_refusal(2, "DONOR_DB_URL"))
+}
+
+test "records that contradict each other stop the run" {
+  with_servers(() => {
+    Peers.add("contacts", [
+      `{"id": "1", "name": "A", "declined_appeals": true, "merged_into": "2"}`,
+    ])
+    expect_refusal(1, "who-gave: contact:1 refers to contact:2, which is missing\n")
+  })
 }

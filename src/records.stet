@@ -86,3 +86,15 @@ pub data Snapshot {
   plans: List<Plan> = [],
   pages: List<Page> = [],
 }
+
+// The records contradict each other, in ways that someone has to mend on the servers.
+pub data BadRecords { problems: List<Text> }
+
+pub fn missing(referrer: Key, target: Key) -> Text {
+  "{referrer} refers to {target}, which is missing"
+}
+
+// Problems are gathered first, so that they can all be mended before the next run.
+pub fn refuse(problems: [Text]) {
+  if not problems.is_empty() { fail BadRecords { problems } }
+}

@@ -1,0 +1,34 @@
+// Short ways to write records in tests.
+import ./records { Key, Kind, Party }
+
+// The first letter of an id says what kind of record it is.
+table kind_of(letter: u8) -> Kind {
+  'h'  => :household
+  'c'  => :contact
+  's'  => :supporter
+  'g'  => :gift
+  'd'  => :donation
+  'p'  => :pledge
+  'm'  => :plan
+  else => :page
+}
+
+pub fn key(id: Str) -> Key { kind_of(id[0]).key(id) }
+
+pub fn optional_key(id: Str) -> Key? {
+  if id == "" { none } else { key(id) }
+}
+
+pub fn party(id: Str, of: Str = "", into: Str = "", email: Str = "") -> Party {
+  Party {
+    key: key(id),
+    name: id,
+    emails: if email == "" { [] } else { [email] },
+    belongs_to: optional_key(of),
+    merged_into: optional_key(into),
+  }
+}
+
+pub fn organization(id: Str, email: Str = "") -> Party {
+  Party { ..party(id, email: email), is_organization: true }
+}
