@@ -40,8 +40,6 @@ pub fn Directory.new(take parties: List<Party>) -> Directory {
   directory
 }
 
-pub fn Directory.has(self, key: Key) -> Bool { @places.has(key) }
-
 pub fn Directory.place_of(self, key: Key) -> Place {
   @places.get(key) else panic("references are checked before they're followed")
 }

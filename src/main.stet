@@ -1,16 +1,27 @@
-// who-gave
+// who-gave --out FOLDER [--as-of DATE]
 //
-// Reads a charity's donor database and its online giving service, and says how much they hold.
+// Reads a charity's donor database and its online giving service, and says what was given this
+// year.
 import cli
 import io
 import printf
-import ./directory { Directory }
+import system
+import time
+import zone
+import ./books { Books }
 import ./donor_db { DonorDb }
 import ./giving { Giving }
+import ./ledger
 import ./records { Snapshot }
+import ./sheets
 
 // Reads the donor database and the giving service.
-data Options is cli.Cli {}
+data Options {
+  out: cli.File,      // write the sheets in this folder
+  as_of: time.Date?,  // count gifts up to this day, which is today if you leave it out
+}
+
+Options is cli.Cli { out as "--out FOLDER", as_of as "--as-of DATE" }
 
 // Why a run stopped, in words for the user.
 data Failure { cause: Cause, messages: List<Text> }
@@ -19,6 +30,7 @@ table Cause   | exit_code: u8 {
   bad_records | 1
   bad_setting | 2
   unreadable  | 3
+  unwritable  | 4
 }
 
 // Each list is read before those that it refers to, so a record that's added during the run can't
@@ -41,7 +53,20 @@ fn read_snapshot(database: DonorDb, online: Giving) -> Snapshot {
   }
 }
 
-fn run(_options: Options) {
+// Each file is replaced whole. The lock keeps two runs from leaving a mix of their files.
+fn save_sheets(folder: Path, all: Books, as_of: time.Date) {
+  io.make_folders(folder)
+  _lock = io.lock("{folder}/")
+  io.save("{folder}/gifts.csv", sheets.gifts(all, as_of))
+}
+
+fn today() -> time.Date { zone.local(system.time_zone()).to_local(Clock.now()).date }
+
+fn run(options: Options) {
+  as_of = (options.as_of else today()) catch e {
+    fail Failure { cause: :bad_setting, messages: ["{e}"] }
+  }
+
   (database, online) = (DonorDb.from_env(), Giving.from_env()) catch e {
     fail Failure { cause: :bad_setting, messages: ["{e}"] }
   }
@@ -50,12 +75,16 @@ fn run(_options: Options) {
     fail Failure { cause: :unreadable, messages: [e.message] }
   }
 
-  donors = Directory(snapshot.parties) catch e {
-    fail Failure { cause: :bad_records, messages: e.problems }
+  all = Books(snapshot) catch e { fail Failure { cause: :bad_records, messages: e.problems } }
+
+  save_sheets(options.out.path(), all, as_of) catch e {
+    fail Failure { cause: :unwritable, messages: ["{e}"] }
   }
 
-  households = Set.of(donors.homes).size
-  Console.print("Read {households} households and {snapshot.entries.size} gift records.")
+  households = Set.of(all.donors.homes).size
+  total = ledger.year_total(all.gifts, as_of)
+  Console.print("Received in {as_of.year}, up to {as_of}: {total.text().with_commas()}")
+  Console.print("Households: {households}")
 }
 
 fn main() -> u8 {

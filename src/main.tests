@@ -1,8 +1,9 @@
 // These tests run the real main against fakes of the servers, on a simulated machine whose date is
 // 2027-03-01.
+import csv
 import server/scenarios {
-  Behavior, CommandResult, FakeResponse, PeerRequest, Peers, peer_address, run_command, set_peer,
-  set_peer_behavior,
+  read_file, Behavior, CommandResult, FakeResponse, PeerRequest, Peers, peer_address, run_command,
+  set_peer, set_peer_behavior,
 }
 
 with scenarios
@@ -49,12 +50,19 @@ fn with_servers(scene: fn()) {
   scenarios.run(main, autostart: false, settings: variables, scene)
 }
 
-fn run_tool() -> CommandResult { run_command("") }
+fn run_tool() -> CommandResult { run_command("--out out") }
+
+// Returns a sheet's rows, with | between the cells.
+fn sheet(name: Str) -> List<Text> {
+  text = read_file("out/{name}.csv") else panic("the sheet wasn't written")
+  csv.rows(text, ',').map(row => row.join("|"))
+}
 
 fn expect_refusal(exit_code: Int, words: Str) {
   outcome = run_tool()
   expect outcome.stderr.contains(words)
   expect outcome.exit_code == exit_code and outcome.stdout == ""
+  expect read_file("out/gifts.csv") is none
 }
 
 // ## Reading the servers
@@ -65,14 +73,14 @@ test "every page is read, and an item on two pages is taken once" {
       Peers.add("gifts", ["\{\"id\": \"g{id}\", \"date\": \"2027-01-05\", \"amount\": 10\}"])
     }
 
-    expect run_tool().stdout.contains("4 gift records")
+    expect run_tool().stdout.contains("Received in 2027, up to 2027-03-01: 40.00\n")
   })
 }
 
 test "the giving service's payout isn't a gift" {
   with_servers(() => {
     Peers.add("gifts", [`{"id": "g1", "date": "2027-01-05", "amount": 900, "payout": true}`])
-    expect run_tool().stdout.contains("0 gift records")
+    expect run_tool().stdout.contains("up to 2027-03-01: 0.00\n")
   })
 }
 
@@ -90,7 +98,7 @@ test "the giving service is read too" {
   with_servers(() => {
     Peers.add("supporters", [`{"id": "s1", "name": "Ann", "declined_appeals": false}`])
     Peers.add("donations", [`{"id": "d1", "date": "2027-01-05", "amount": 9, "status": "settled"}`])
-    expect run_tool().stdout.contains("1 households and 1 gift records")
+    expect run_tool().stdout.contains("up to 2027-03-01: 9.00\nHouseholds: 1\n")
   })
 }
 
@@ -148,5 +156,44 @@ test "records that contradict each other stop the run" {
       `{"id": "1", "name": "A", "declined_appeals": true, "merged_into": "2"}`,
     ])
     expect_refusal(1, "who-gave: contact:1 refers to contact:2, which is missing\n")
+  })
+}
+
+// ## The sheets
+
+test "the gift sheet says who paid, who to thank and what was counted" {
+  with_servers(() => {
+    Peers.add("contacts", [
+      `{"id": "1", "name": "Ann", "declined_appeals": false}`,
+      `{"id": "2", "name": "Acme", "organization": true, "declined_appeals": false}`,
+    ])
+    Peers.add("supporters", [`{"id": "1", "name": "=Bo()", "declined_appeals": false}`])
+    Peers.add("gifts", [
+      `{"id": "1", "date": "2027-02-01", "amount": 50, "via": "employer_match", "payer_id": "2", "credited_ids": ["1"]}`,
+      `{"id": "2", "date": "2027-01-06", "amount": 9.5, "donation_id": "1"}`,
+      `{"id": "3", "date": "2027-02-02", "amount": 7, "refunded": 7}`,
+      `{"id": "4", "date": "2027-04-01", "amount": 7}`,
+      `{"id": "5", "date": "2026-04-01", "amount": 7}`,
+    ])
+    Peers.add("donations", [
+      `{"id": "1", "date": "2027-01-05", "amount": 9.5, "status": "settled", "payer_id": "1"}`,
+      `{"id": "2", "date": "2027-02-03", "amount": 7, "status": "failed"}`,
+    ])
+    expect run_tool().stdout.contains("up to 2027-03-01: 59.50\n")
+    expect sheet("gifts") == [
+      "date|counted|status|via|paid_by|thank|records",
+      "2027-01-05|9.50|received|direct|'=Bo() (supporter:1)|'=Bo() (supporter:1) gave|gift:2 donation:1",
+      "2027-02-01|50.00|received|employer_match|Acme (contact:2)|Ann (contact:1) matched|gift:1",
+      "2027-02-02|0.00|refunded|direct|||gift:3",
+      "2027-02-03|0.00|failed|direct|||donation:2",
+      "2027-04-01|0.00|later|direct|||gift:4",
+    ]
+  })
+}
+
+test "a folder that can't be written is reported" {
+  with_servers(() => {
+    scenarios.write_file("out", "a file")
+    expect_refusal(4, "out")
   })
 }

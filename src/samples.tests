@@ -1,5 +1,6 @@
 // Short ways to write records in tests.
-import ./records { Key, Kind, Party }
+import time
+import ./records { Amount, Entry, Key, Kind, Party }
 
 // The first letter of an id says what kind of record it is.
 table kind_of(letter: u8) -> Kind {
@@ -31,4 +32,10 @@ pub fn party(id: Str, of: Str = "", into: Str = "", email: Str = "") -> Party {
 
 pub fn organization(id: Str, email: Str = "") -> Party {
   Party { ..party(id, email: email), is_organization: true }
+}
+
+pub fn day(text: Str) -> time.Date { time.Date.read(text) else panic("that isn't a date") }
+
+pub fn entry(id: Str, date: Str, amount: Amount, payer: Str = "") -> Entry {
+  Entry { key: key(id), date: day(date), amount, payer: optional_key(payer) }
 }
