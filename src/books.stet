@@ -1,23 +1,28 @@
-// The two servers' records, checked against each other and put together.
+// The two servers' records, checked against each other and put together as of one day.
+import time
 import ./credit { Credit }
 import ./directory { Directory }
 import ./ledger { Gift }
+import ./pledges { Standing }
 import ./records { Key, Snapshot }
 
 pub type Books {
+  pub readonly as_of: time.Date,
   pub readonly donors: Directory,
   pub readonly gifts: List<Gift>,
   pub readonly credits: List<Credit>,  // one for each gift, in the same order
+  pub readonly standings: List<Standing>,
 } where credits.size == gifts.size
 
-pub fn Books.new(snapshot: Snapshot) -> Books {
+pub fn Books.new(snapshot: Snapshot, as_of: time.Date) -> Books {
   records.refuse(missing_records(snapshot))
 
   donors = Directory(snapshot.parties)
   gifts = ledger.combine(snapshot.entries)
   page_owners = Map.of(snapshot.pages, page => (page.key, page.owner))
   credits = gifts.map(gift => credit.of_gift(gift, donors, page_owners))
-  Books { donors, gifts, credits }
+  standings = pledges.apply(snapshot.pledges, snapshot.plans, gifts, as_of)
+  Books { as_of, donors, gifts, credits, standings }
 }
 
 // Checks what gifts, pledges, plans and pages refer to. The directory checks the rest. An entry's

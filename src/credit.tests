@@ -1,6 +1,6 @@
 import ./books { Books }
 import ./records { BadRecords, Entry, Page, Snapshot }
-import ./samples { entry, key, organization, party }
+import ./samples { day, entry, key, organization, party }
 
 // c1 and c2 are a couple, and s1 is c1 online. c3 is a friend, and c4 is a firm or a fund.
 fn describe(entries: [Entry]) -> Text {
@@ -13,7 +13,8 @@ fn describe(entries: [Entry]) -> Text {
     party("s3", of: "c3"),
     organization("c4"),
   ]
-  all = Books(Snapshot { parties, entries, pages: [Page { key: key("f1"), owner: key("s1") }] })
+  pages = [Page { key: key("f1"), owner: key("s1") }]
+  all = Books(Snapshot { parties, entries, pages }, day("2026-11-15"))
   [credit] = all.credits else panic("the entries are one gift")
   payer = if credit.payer is some(place) { parties[place].name } else { "nobody" }
   thanks = credit.thanked.map((household, role) => ", {parties[household].name} {role.name}")

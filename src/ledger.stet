@@ -53,6 +53,13 @@ pub fn Gift.is_received(self, as_of: time.Date) -> Bool {
   @status == :settled and @amount > 0 and @date <= as_of
 }
 
+// Whether the donor has sent this money, and the charity doesn't have it yet.
+pub fn Gift.is_coming(self, as_of: time.Date) -> Bool {
+  @status != :failed and @amount > 0 and not @is_received(as_of)
+}
+
+pub fn Gift.plan(self) -> Key? { @entries.first_where(entry => entry.plan is not none)?.plan }
+
 // What this gift adds to the total for the year of `as_of`, up to that day.
 pub fn Gift.counted(self, as_of: time.Date) -> Amount {
   if @is_received(as_of) and @date.year == as_of.year { @amount } else { 0 }

@@ -54,10 +54,10 @@ fn read_snapshot(database: DonorDb, online: Giving) -> Snapshot {
 }
 
 // Each file is replaced whole. The lock keeps two runs from leaving a mix of their files.
-fn save_sheets(folder: Path, all: Books, as_of: time.Date) {
+fn save_sheets(folder: Path, all: Books) {
   io.make_folders(folder)
   _lock = io.lock("{folder}/")
-  io.save("{folder}/gifts.csv", sheets.gifts(all, as_of))
+  io.save("{folder}/gifts.csv", sheets.gifts(all))
 }
 
 fn today() -> time.Date { zone.local(system.time_zone()).to_local(Clock.now()).date }
@@ -75,15 +75,19 @@ fn run(options: Options) {
     fail Failure { cause: :unreadable, messages: [e.message] }
   }
 
-  all = Books(snapshot) catch e { fail Failure { cause: :bad_records, messages: e.problems } }
+  all = Books(snapshot, as_of) catch e {
+    fail Failure { cause: :bad_records, messages: e.problems }
+  }
 
-  save_sheets(options.out.path(), all, as_of) catch e {
+  save_sheets(options.out.path(), all) catch e {
     fail Failure { cause: :unwritable, messages: ["{e}"] }
   }
 
   households = Set.of(all.donors.homes).size
   total = ledger.year_total(all.gifts, as_of)
   Console.print("Received in {as_of.year}, up to {as_of}: {total.text().with_commas()}")
+  owed = all.standings.sum(standing => standing.balance)
+  Console.print("Pledged and not yet received: {owed.text().with_commas()}")
   Console.print("Households: {households}")
 }
 

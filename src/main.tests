@@ -98,7 +98,7 @@ test "the giving service is read too" {
   with_servers(() => {
     Peers.add("supporters", [`{"id": "s1", "name": "Ann", "declined_appeals": false}`])
     Peers.add("donations", [`{"id": "d1", "date": "2027-01-05", "amount": 9, "status": "settled"}`])
-    expect run_tool().stdout.contains("up to 2027-03-01: 9.00\nHouseholds: 1\n")
+    expect run_tool().stdout.contains("up to 2027-03-01: 9.00\n")
   })
 }
 
@@ -188,6 +188,15 @@ test "the gift sheet says who paid, who to thank and what was counted" {
       "2027-02-03|0.00|failed|direct|||donation:2",
       "2027-04-01|0.00|later|direct|||gift:4",
     ]
+  })
+}
+
+test "a pledge isn't in the total, and its payments are" {
+  with_servers(() => {
+    Peers.add("contacts", [`{"id": "1", "name": "Ann", "declined_appeals": false}`])
+    Peers.add("pledges", [`{"id": "1", "contact_id": "1", "date": "2027-01-02", "amount": 5000}`])
+    Peers.add("gifts", [`{"id": "1", "date": "2027-02-01", "amount": 1250, "pledge_id": "1"}`])
+    expect run_tool().stdout.contains(": 1,250.00\nPledged and not yet received: 3,750.00\n")
   })
 }
 

@@ -1,6 +1,6 @@
 // Short ways to write records in tests.
 import time
-import ./records { Amount, Entry, Key, Kind, Party }
+import ./records { Amount, Entry, Key, Kind, Party, Pledge }
 
 // The first letter of an id says what kind of record it is.
 table kind_of(letter: u8) -> Kind {
@@ -38,4 +38,8 @@ pub fn day(text: Str) -> time.Date { time.Date.read(text) else panic("that isn't
 
 pub fn entry(id: Str, date: Str, amount: Amount, payer: Str = "") -> Entry {
   Entry { key: key(id), date: day(date), amount, payer: optional_key(payer) }
+}
+
+pub fn pledge(id: Str, pledger: Str, date: Str, amount: Amount) -> Pledge {
+  Pledge { key: key(id), pledger: key(pledger), date: day(date), amount }
 }

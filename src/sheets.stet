@@ -21,7 +21,8 @@ fn label(donors: Directory, place: Place) -> Text {
 }
 
 // Has a row for each gift that's dated in the year. Its `counted` column adds up to the total.
-pub fn gifts(all: Books, as_of: time.Date) -> Text {
+pub fn gifts(all: Books) -> Text {
+  as_of = all.as_of
   var sheet = start_sheet([
     ("date", :general),
     ("counted", :general),
