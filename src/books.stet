@@ -4,7 +4,7 @@ import ./credit { Credit }
 import ./directory { Directory }
 import ./ledger { Gift }
 import ./pledges { Standing }
-import ./records { Key, Snapshot }
+import ./records { Key, Plan, Snapshot }
 
 pub type Books {
   pub readonly as_of: time.Date,
@@ -12,6 +12,7 @@ pub type Books {
   pub readonly gifts: List<Gift>,
   pub readonly credits: List<Credit>,  // one for each gift, in the same order
   pub readonly standings: List<Standing>,
+  pub readonly plans: List<Plan>,
 } where credits.size == gifts.size
 
 pub fn Books.new(snapshot: Snapshot, as_of: time.Date) -> Books {
@@ -22,7 +23,7 @@ pub fn Books.new(snapshot: Snapshot, as_of: time.Date) -> Books {
   page_owners = Map.of(snapshot.pages, page => (page.key, page.owner))
   credits = gifts.map(gift => credit.of_gift(gift, donors, page_owners))
   standings = pledges.apply(snapshot.pledges, snapshot.plans, gifts, as_of)
-  Books { as_of, donors, gifts, credits, standings }
+  Books { as_of, donors, gifts, credits, standings, plans: snapshot.plans }
 }
 
 // Checks what gifts, pledges, plans and pages refer to. The directory checks the rest. An entry's

@@ -13,8 +13,7 @@ pub data Standing {
 // `coming` is for payments that are pending, or dated after the day of the run.
 data Payments { received: Money = 0, coming: Money = 0 } where received >= 0 and coming >= 0
 
-// Returns the pledges that had been made by `as_of`. Fails if a gift's entries name different
-// pledges, since it could then pay off both.
+// Fails if a gift's entries name different pledges, since it could then pay off both.
 pub fn apply(pledges: [Pledge], plans: [Plan], gifts: [Gift], as_of: time.Date) -> List<Standing> {
   pledge_dates = Map.of(pledges, pledge => (pledge.key, pledge.date))
   plan_pledges = Map.of(plans, plan => (plan.key, plan.pledge))
@@ -33,9 +32,7 @@ pub fn apply(pledges: [Pledge], plans: [Plan], gifts: [Gift], as_of: time.Date) 
   }
 
   records.refuse(problems)
-  pledges
-    .filter(pledge => pledge.date <= as_of)
-    .map(pledge => standing(pledge, payments.get(pledge.key) else Payments {}))
+  pledges.map(pledge => standing(pledge, payments.get(pledge.key) else Payments {}, as_of))
 }
 
 // A plan may be older than the pledge that it now pays, and its earlier gifts aren't installments.
@@ -44,9 +41,9 @@ fn paid_by_plan(gift: Gift, plan_pledges: Map<Key, Key?>, dates: Map<Key, time.D
   if gift.date >= dates[pledge] { pledge } else { none }
 }
 
-fn standing(pledge: Pledge, paid: Payments) -> Standing {
+fn standing(pledge: Pledge, paid: Payments, as_of: time.Date) -> Standing {
   // A payment moves money out of the balance, so the two never add up to more than was promised.
-  claim if pledge.is_canceled or paid.received >= pledge.amount {
+  claim if pledge.is_canceled or pledge.date > as_of or paid.received >= pledge.amount {
     result.balance == 0
   } else {
     result.balance + paid.received == pledge.amount
@@ -56,7 +53,8 @@ fn standing(pledge: Pledge, paid: Payments) -> Standing {
   claim result.due <= result.balance
   claim result.due == 0 or result.due + paid.received + paid.coming <= pledge.amount
 
-  balance = if pledge.is_canceled { 0 } else { remainder(pledge.amount, paid.received) }
+  is_open = not pledge.is_canceled and pledge.date <= as_of
+  balance = if is_open { remainder(pledge.amount, paid.received) } else { 0 }
   unsent = remainder(balance, paid.coming)
   due = if pledge.installment is some(each) and 0 < each < unsent { each } else { unsent }
   Standing { pledge, balance, due }

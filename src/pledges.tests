@@ -13,7 +13,8 @@ fn after(entries: [Entry], made: Pledge = promise) -> Text {
     pledge: key("p1"),
   }
 
-  [now] = apply([made], [plan], ledger.combine(entries), day("2026-11-15")) else return "not made"
+  [now] = apply([made], [plan], ledger.combine(entries), day("2026-11-15"))
+    else panic("there's one pledge")
   "{now.balance} {now.due}"
 }
 
@@ -59,7 +60,7 @@ test "money that's on its way is still owed, but isn't asked for again" {
 
 test "a canceled pledge or a later one has no balance" {
   expect after([], Pledge { ..promise, is_canceled: true }) == "0.00 0.00"
-  expect after([], Pledge { ..promise, date: day("2026-11-16") }) == "not made"
+  expect after([], Pledge { ..promise, date: day("2026-11-16") }) == "0.00 0.00"
 }
 
 test "a gift can't pay two pledges" {
