@@ -13,7 +13,7 @@ pub type Directory {
   pub readonly survivors: List<Place>,  // what each record is, after all of its merges
   pub readonly homes: List<Place>,      // each record's household
   places: Map<Key, Place>,
-}
+} where survivors.size == parties.size and homes.size == parties.size
 
 // Fails if a record names one that's missing, or if merges go round in a circle. To carry on
 // would risk losing someone's gifts or their decline.

@@ -43,3 +43,5 @@ pub fn entry(id: Str, date: Str, amount: Amount, payer: Str = "") -> Entry {
 pub fn pledge(id: Str, pledger: Str, date: Str, amount: Amount) -> Pledge {
   Pledge { key: key(id), pledger: key(pledger), date: day(date), amount }
 }
+
+pub fn declined(take one: Party) -> Party { Party { ..one, has_declined: true } }
