@@ -4,4 +4,4 @@ stet 55 sha384:26ddffcae810c9e652173bd82c143449b901fbec22662ef3d37be99e9c436ea6b
 limits src/main.stet
   may connect to $DONOR_DB_URL with DONOR_DB_TOKEN, $GIVING_URL with GIVING_TOKEN
   may edit $--out
-  may read /etc/localtime, /usr/share/zoneinfo
+  may read $--rules, /etc/localtime, /usr/share/zoneinfo

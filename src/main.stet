@@ -1,27 +1,33 @@
-// who-gave --out FOLDER [--as-of DATE]
+// who-gave --out FOLDER [--rules FILE] [--as-of DATE]
 //
-// Reads a charity's donor database and its online giving service, and says what was given this
-// year.
+// Reads a charity's donor database and its online giving service, and writes a year-end appeal
+// list. It changes nothing on either server.
 import cli
 import io
 import printf
+import settings
 import system
 import time
 import zone
+import ./appeal { Appeal }
 import ./books { Books }
 import ./donor_db { DonorDb }
 import ./giving { Giving }
 import ./ledger
 import ./records { Snapshot }
+import ./rules { Letter, Rules }
 import ./sheets
 
-// Reads the donor database and the giving service.
+// Writes a year-end appeal list. Set DONOR_DB_URL, DONOR_DB_TOKEN, GIVING_URL and GIVING_TOKEN.
 data Options {
   out: cli.File,      // write the sheets in this folder
+  rules: cli.File?,   // read the team's rules from this JSON file
   as_of: time.Date?,  // count gifts up to this day, which is today if you leave it out
 }
 
-Options is cli.Cli { out as "--out FOLDER", as_of as "--as-of DATE" }
+Options is cli.Cli {
+  out as "--out FOLDER", rules as "--rules FILE", as_of as "--as-of DATE"
+}
 
 // Why a run stopped, in words for the user.
 data Failure { cause: Cause, messages: List<Text> }
@@ -54,20 +60,41 @@ fn read_snapshot(database: DonorDb, online: Giving) -> Snapshot {
 }
 
 // Each file is replaced whole. The lock keeps two runs from leaving a mix of their files.
-fn save_sheets(folder: Path, all: Books) {
+fn save_sheets(folder: Path, all: Books, list: Appeal) {
   io.make_folders(folder)
   _lock = io.lock("{folder}/")
+  io.save("{folder}/appeals.csv", sheets.appeals(list.requests, all))
+  io.save("{folder}/left-off.csv", sheets.left_off(list.omissions, all.donors))
   io.save("{folder}/gifts.csv", sheets.gifts(all))
+}
+
+fn print_summary(all: Books, list: Appeal) {
+  total = ledger.year_total(all.gifts, all.as_of)
+  owed = all.standings.sum(standing => standing.balance)
+  Console.print("Received in {all.as_of.year}, up to {all.as_of}: {total.text().with_commas()}")
+  Console.print("Pledged and not yet received: {owed.text().with_commas()}")
+  Console.print("Households on the list: {list.requests.size.with_commas()}")
+  for letter in Letter.all {
+    count = list.requests.count(request => request.letter == letter)
+    if count > 0 { Console.print("  {letter.name}: {count.with_commas()}") }
+  }
+
+  Console.print("Left off: {list.omissions.size.with_commas()}")
 }
 
 fn today() -> time.Date { zone.local(system.time_zone()).to_local(Clock.now()).date }
 
-fn run(options: Options) {
-  as_of = (options.as_of else today()) catch e {
-    fail Failure { cause: :bad_setting, messages: ["{e}"] }
-  }
+fn read_rules(file: cli.File?) -> Rules {
+  if file is some(named) { settings.json_file<Rules>(named.path()) } else { Rules {} }
+}
 
-  (database, online) = (DonorDb.from_env(), Giving.from_env()) catch e {
+fn run(options: Options) {
+  (as_of, team, database, online) = (
+    options.as_of else today(),
+    read_rules(options.rules),
+    DonorDb.from_env(),
+    Giving.from_env(),
+  ) catch e {
     fail Failure { cause: :bad_setting, messages: ["{e}"] }
   }
 
@@ -79,16 +106,12 @@ fn run(options: Options) {
     fail Failure { cause: :bad_records, messages: e.problems }
   }
 
-  save_sheets(options.out.path(), all) catch e {
+  list = appeal.make(all, team)
+  save_sheets(options.out.path(), all, list) catch e {
     fail Failure { cause: :unwritable, messages: ["{e}"] }
   }
 
-  households = Set.of(all.donors.homes).size
-  total = ledger.year_total(all.gifts, as_of)
-  Console.print("Received in {as_of.year}, up to {as_of}: {total.text().with_commas()}")
-  owed = all.standings.sum(standing => standing.balance)
-  Console.print("Pledged and not yet received: {owed.text().with_commas()}")
-  Console.print("Households: {households}")
+  print_summary(all, list)
 }
 
 fn main() -> u8 {

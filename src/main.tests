@@ -1,6 +1,7 @@
 // These tests run the real main against fakes of the servers, on a simulated machine whose date is
 // 2027-03-01.
 import csv
+import tasks
 import server/scenarios {
   read_file, Behavior, CommandResult, FakeResponse, PeerRequest, Peers, peer_address, run_command,
   set_peer, set_peer_behavior,
@@ -50,7 +51,7 @@ fn with_servers(scene: fn()) {
   scenarios.run(main, autostart: false, settings: variables, scene)
 }
 
-fn run_tool() -> CommandResult { run_command("--out out") }
+fn run_tool(options: Str = "") -> CommandResult { run_command("--out out {options}") }
 
 // Returns a sheet's rows, with | between the cells.
 fn sheet(name: Str) -> List<Text> {
@@ -58,11 +59,11 @@ fn sheet(name: Str) -> List<Text> {
   csv.rows(text, ',').map(row => row.join("|"))
 }
 
-fn expect_refusal(exit_code: Int, words: Str) {
-  outcome = run_tool()
+fn expect_refusal(exit_code: Int, words: Str, options: Str = "") {
+  outcome = run_tool(options)
   expect outcome.stderr.contains(words)
   expect outcome.exit_code == exit_code and outcome.stdout == ""
-  expect read_file("out/gifts.csv") is none
+  expect read_file("out/appeals.csv") is none
 }
 
 // ## Reading the servers
@@ -204,5 +205,132 @@ test "a folder that can't be written is reported" {
   with_servers(() => {
     scenarios.write_file("out", "a file")
     expect_refusal(4, "out")
+  })
+}
+
+// ## A whole charity
+
+// The Lees gave by check until Ann began giving online. Bo raises money and Cy gives monthly. Di
+// has a pledge, which her family's fund pays, and Ed has lapsed. Flo declined on an old profile.
+fn add_charity() {
+  Peers.add("households", [
+    `{"id": "1", "name": "The Lees", "address": "1 Elm St, Dover", "declined_appeals": false}`,
+    `{"id": "2", "name": "Lee (old)", "merged_into": "1", "declined_appeals": false}`,
+  ])
+  Peers.add("contacts", [
+    `{"id": "ann", "name": "Ann Lee", "emails": ["ann@x"], "household_id": "2", "declined_appeals": false}`,
+    `{"id": "di", "name": "Di", "address": "4 Oak St", "declined_appeals": false}`,
+    `{"id": "ed", "name": "Ed", "address": "5 Ash St", "declined_appeals": false}`,
+    `{"id": "flo", "name": "Flo", "declined_appeals": false}`,
+    `{"id": "fund", "name": "Trust", "organization": true, "declined_appeals": false}`,
+    `{"id": "gus", "name": "Gus", "deceased": true, "declined_appeals": false}`,
+  ])
+  Peers.add("pledges", [
+    `{"id": "1", "contact_id": "di", "date": "2026-01-02", "amount": 3000, "installment": 1000}`,
+  ])
+  Peers.add("gifts", [
+    `{"id": "1", "date": "2023-12-01", "amount": 100, "payer_id": "ann"}`,
+    `{"id": "2", "date": "2022-12-01", "amount": 200, "payer_id": "ed"}`,
+    `{"id": "3", "date": "2026-06-01", "amount": 1000, "via": "family_fund", "payer_id": "fund", "credited_ids": ["di"], "pledge_id": "1"}`,
+    `{"id": "4", "date": "2026-07-01", "amount": 40, "payer_id": "flo"}`,
+  ])
+  Peers.add("supporters", [
+    `{"id": "ann", "name": "Annie", "email": "ANN@x", "declined_appeals": false}`,
+    `{"id": "bo", "name": "Bo", "email": "bo@x", "declined_appeals": false}`,
+    `{"id": "cy", "name": "Cy", "email": "cy@x", "declined_appeals": false}`,
+    `{"id": "flo", "name": "Flo", "contact_id": "flo", "declined_appeals": false}`,
+    `{"id": "old", "name": "Florence", "merged_into": "flo", "declined_appeals": true}`,
+  ])
+  Peers.add("pages", [`{"id": "run", "owner_id": "bo"}`])
+  Peers.add("plans", [`{"id": "1", "supporter_id": "cy", "amount": 20, "status": "active"}`])
+  Peers.add("donations", [
+    `{"id": "1", "date": "2026-10-01", "amount": 120, "status": "settled", "payer_id": "ann", "page_id": "run"}`,
+    `{"id": "2", "date": "2026-11-01", "amount": 20, "status": "settled", "payer_id": "cy", "plan_id": "1"}`,
+  ])
+}
+
+const year_end = "--as-of 2026-11-15"
+
+const charity_list: List<Text> = [
+  "household|name|address|email|letter|suggested|gave_this_year|matched_this_year|raised_this_year|last_gave|monthly|pledge_balance|history",
+  "household:1|The Lees|1 Elm St, Dover|ann@x|thank_you|120.00|120.00|0.00|0.00|2026-10-01|0.00|0.00|2023: gave 100.00; 2026: gave 120.00",
+  "contact:di|Di|4 Oak St||pledge_reminder|1000.00|1000.00|0.00|0.00|2026-06-01|0.00|2000.00|2026: gave 1000.00",
+  "contact:ed|Ed|5 Ash St||we_miss_you|150.00|0.00|0.00|0.00|2022-12-01|0.00|0.00|2022: gave 200.00",
+  "supporter:bo|Bo||bo@x|fundraiser|25.00|0.00|0.00|120.00||0.00|0.00|2026: raised 120.00",
+  "supporter:cy|Cy||cy@x|monthly|40.00|20.00|0.00|0.00|2026-11-01|20.00|0.00|2026: gave 20.00",
+]
+
+test "each household gets a fitting request, or a reason for being left off" {
+  with_servers(() => {
+    add_charity()
+    expect run_tool(year_end) == CommandResult {
+      stdout: """
+        Received in 2026, up to 2026-11-15: 1,180.00
+        Pledged and not yet received: 2,000.00
+        Households on the list: 5
+          monthly: 1
+          pledge_reminder: 1
+          thank_you: 1
+          fundraiser: 1
+          we_miss_you: 1
+        Left off: 3
+
+        """,
+    }
+
+    expect sheet("appeals") == charity_list
+    expect sheet("left-off") == [
+      "household|name|reason",
+      "contact:flo|Flo|declined: Florence (supporter:old)",
+      "contact:fund|Trust|organization",
+      "contact:gus|Gus|deceased",
+    ]
+  })
+}
+
+test "the team's rules come from a file" {
+  with_servers(() => {
+    add_charity()
+    scenarios.write_file(
+      "team.json",
+      `{"lapsed_after_months": 60, "ask_percent": {"renewal": 150}}`,
+    )
+    expect run_tool("{year_end} --rules team.json").exit_code == 0
+    expect sheet("appeals")[3].starts_with("contact:ed|Ed|5 Ash St||renewal|300.00|")
+  })
+}
+
+test "a mistake in the rules is named" {
+  (text, words) = each(
+    (`{"lapsed_after_months": 11}`, "lapsed_after_months"),
+    (`{"minimun_ask": 5}`, "minimun_ask"),
+    (`{"minimum_ask": 50, "maximum_ask": 40}`, "minimum_ask is above maximum_ask"),
+    (`{"round_up_to": 0}`, "round_up_to"),
+  )
+  with_servers(() => {
+    scenarios.write_file("team.json", text)
+    expect_refusal(2, words, "--rules team.json")
+  })
+}
+
+test "whatever fails, there's the whole list or none" {
+  with_servers(() => {
+    add_charity()
+    outcome = simulate(() => run_tool(year_end))
+    if outcome.exit_code == 0 or read_file("out/appeals.csv") is not none {
+      expect sheet("appeals") == charity_list
+    }
+
+    expect run_tool(year_end).exit_code == 0 and sheet("appeals") == charity_list
+  })
+}
+
+test "two runs at once leave the sheets of one of them" {
+  with_servers(() => {
+    add_charity()
+    days = [year_end, "--as-of 2023-12-31"]
+    outcomes = simulate(only: [], () => tasks.map_index(2, n => run_tool(days[n])))
+    expect outcomes.all(outcome => outcome.exit_code == 0)
+    expect (sheet("appeals") == charity_list) == sheet("gifts")[1].starts_with("2026")
   })
 }
