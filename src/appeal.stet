@@ -8,7 +8,13 @@ import ./households { Household, Obstacle }
 import ./records { Money }
 import ./rules { Letter, Rules }
 
-pub data Request { household: Household, past: History, letter: Letter, ask: Money }
+pub data Request {
+  household: Household,
+  circle: Size,  // the same for households that may be the same people
+  past: History,
+  letter: Letter,
+  ask: Money,
+}
 
 // The last two hold back a letter that might wrongly treat its reader as absent.
 pub type Reason =
@@ -67,18 +73,24 @@ fn choose(
     place = household.place
     past = histories[place]
     letter = team.letter(past, as_of)
-    supporter = supporter_in_circle.get(reach.labels[place])
+    circle = reach.labels[place]
     reason: Reason? = if reach.declined_by[place] is some(record) {
       :declined(record)
     } else if household.obstacle is some(obstacle) {
       :nobody_to_ask(obstacle)
     } else {
-      reason_to_hold(letter, past, supporter)
+      reason_to_hold(letter, past, supporter_in_circle.get(circle))
     }
 
     match reason {
       some(why) => appeal.omissions.push(Omission { household: place, reason: why })
-      none => appeal.requests.push(Request { household, past, letter, ask: team.ask(letter, past) })
+      none => appeal.requests.push(Request {
+        household,
+        circle,
+        past,
+        letter,
+        ask: team.ask(letter, past),
+      })
     }
   }
 

@@ -15,6 +15,7 @@ import ./donor_db { DonorDb }
 import ./giving { Giving }
 import ./ledger
 import ./records { Snapshot }
+import ./review { Doubt }
 import ./rules { Letter, Rules }
 import ./sheets
 
@@ -60,15 +61,16 @@ fn read_snapshot(database: DonorDb, online: Giving) -> Snapshot {
 }
 
 // Each file is replaced whole. The lock keeps two runs from leaving a mix of their files.
-fn save_sheets(folder: Path, all: Books, list: Appeal) {
+fn save_sheets(folder: Path, all: Books, list: Appeal, doubts: [Doubt]) {
   io.make_folders(folder)
   _lock = io.lock("{folder}/")
   io.save("{folder}/appeals.csv", sheets.appeals(list.requests, all))
   io.save("{folder}/left-off.csv", sheets.left_off(list.omissions, all.donors))
   io.save("{folder}/gifts.csv", sheets.gifts(all))
+  io.save("{folder}/review.csv", sheets.questions(doubts))
 }
 
-fn print_summary(all: Books, list: Appeal) {
+fn print_summary(all: Books, list: Appeal, doubts: [Doubt]) {
   total = ledger.year_total(all.gifts, all.as_of)
   owed = all.standings.sum(standing => standing.balance)
   Console.print("Received in {all.as_of.year}, up to {all.as_of}: {total.text().with_commas()}")
@@ -80,6 +82,7 @@ fn print_summary(all: Books, list: Appeal) {
   }
 
   Console.print("Left off: {list.omissions.size.with_commas()}")
+  Console.print("Questions to review: {doubts.size.with_commas()}")
 }
 
 fn today() -> time.Date { zone.local(system.time_zone()).to_local(Clock.now()).date }
@@ -107,11 +110,12 @@ fn run(options: Options) {
   }
 
   list = appeal.make(all, team)
-  save_sheets(options.out.path(), all, list) catch e {
+  doubts = review.doubts(all, list.requests)
+  save_sheets(options.out.path(), all, list, doubts) catch e {
     fail Failure { cause: :unwritable, messages: ["{e}"] }
   }
 
-  print_summary(all, list)
+  print_summary(all, list, doubts)
 }
 
 fn main() -> u8 {

@@ -274,6 +274,7 @@ test "each household gets a fitting request, or a reason for being left off" {
           fundraiser: 1
           we_miss_you: 1
         Left off: 3
+        Questions to review: 0
 
         """,
     }
@@ -285,6 +286,16 @@ test "each household gets a fitting request, or a reason for being left off" {
       "contact:fund|Trust|organization",
       "contact:gus|Gus|deceased",
     ]
+  })
+}
+
+test "a doubtful gift is put to the team" {
+  with_servers(() => {
+    add_charity()
+    Peers.add("gifts", [`{"id": "5", "date": "2026-10-03", "amount": 120, "payer_id": "ann"}`])
+    expect run_tool(year_end).stdout.ends_with("Questions to review: 1\n")
+    expect sheet("review")
+      == ["record|question", "gift:5|Is this the same gift as donation:1? Both were counted."]
   })
 }
 

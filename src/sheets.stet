@@ -6,6 +6,7 @@ import ./appeal { Omission, Reason, Request }
 import ./books { Books }
 import ./directory { Directory, Place }
 import ./ledger { Gift }
+import ./review { Doubt }
 
 fn start_sheet(columns: [(Str, csv.ColumnFormat)]) -> csv.Writer {
   var sheet = csv.Writer.for_people(',', columns.map(((_, format)) => format))
@@ -122,4 +123,10 @@ fn status(gift: Gift, as_of: time.Date) -> Str {
     :settled if gift.amount == 0 and gift.entries.any(entry => entry.refunded > 0) => "refunded"
     :settled => "received"
   }
+}
+
+pub fn questions(doubts: [Doubt]) -> Text {
+  var sheet = start_sheet([("record", :words), ("question", :words)])
+  for doubt in doubts { sheet.write_row(["{doubt.record}", doubt.question]) }
+  finish(sheet)
 }
