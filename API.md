@@ -6,7 +6,7 @@ Every call is a GET with `Authorization: Bearer TOKEN`. Each list comes a page a
 
 - A page can be up to 16 MiB. `next` must be there, and is null on the last page.
 - A call has 30 seconds. After a lost connection, a 429, 500, 502, 503 or 504, it's tried up to four times in all.
-- Ids are strings. Dates are like `"2026-12-31"`, in the charity's own time zone.
+- Ids are strings, and can't be blank. Dates are like `"2026-12-31"`, in the charity's own time zone.
 - Amounts are JSON numbers with at most two decimal places, from 0 to 10 billion.
 - Fields in **bold** are required. Unknown fields are ignored.
 - A record that was merged away stays in its list, with `merged_into` set to the id of the one that replaced it.

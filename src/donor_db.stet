@@ -2,7 +2,7 @@
 import json { Json }
 import time
 import web
-import ./records { Amount, Entry, Kind, Party, Pledge, Via }
+import ./records { Amount, Entry, Id, Kind, Party, Pledge, Via }
 import ./server { Server }
 
 pub type DonorDb { server: Server }
@@ -14,41 +14,41 @@ pub fn DonorDb.from_env() -> DonorDb {
 
 // `declined_appeals` has no default, because silence must not be taken for consent.
 data Household is Json {
-  id: Text,
+  id: Id,
   name: Text,
   address: Text?,
   declined_appeals: Bool,
-  merged_into: Text?,
+  merged_into: Id?,
 }
 
 data Contact is Json {
-  id: Text,
+  id: Id,
   name: Text,
   emails: List<Text> = [],
   address: Text?,
   organization: Bool = false,
   deceased: Bool = false,
   declined_appeals: Bool,
-  household_id: Text?,
-  merged_into: Text?,
+  household_id: Id?,
+  merged_into: Id?,
 }
 
 data Gift is Json {
-  id: Text,
+  id: Id,
   date: time.Date,
   amount: Amount,
   refunded: Amount = 0,
   via: Via = :direct,
-  payer_id: Text?,
-  credited_ids: List<Text> = [],
-  pledge_id: Text?,
-  donation_id: Text?,
+  payer_id: Id?,
+  credited_ids: List<Id> = [],
+  pledge_id: Id?,
+  donation_id: Id?,
   payout: Bool = false,
 } where refunded <= amount, "more was refunded than was given"
 
 data PledgeRow is Json {
-  id: Text,
-  contact_id: Text,
+  id: Id,
+  contact_id: Id,
   date: time.Date,
   amount: Amount,
   installment: Amount?,

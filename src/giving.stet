@@ -2,7 +2,7 @@
 import json { Json }
 import time
 import web
-import ./records { Amount, Entry, Kind, Page, Party, Plan, PlanStatus, Status, Via }
+import ./records { Amount, Entry, Id, Kind, Page, Party, Plan, PlanStatus, Status, Via }
 import ./server { Server }
 
 pub type Giving { server: Server }
@@ -14,39 +14,39 @@ pub fn Giving.from_env() -> Giving {
 
 // `declined_appeals` has no default, because silence must not be taken for consent.
 data Supporter is Json {
-  id: Text,
+  id: Id,
   name: Text,
   email: Text?,
   address: Text?,
   organization: Bool = false,
   declined_appeals: Bool,
-  contact_id: Text?,
-  merged_into: Text?,
+  contact_id: Id?,
+  merged_into: Id?,
 }
 
 data Donation is Json {
-  id: Text,
+  id: Id,
   date: time.Date,
   amount: Amount,
   refunded: Amount = 0,
   status: Status,
   via: Via = :direct,
-  payer_id: Text?,
-  credited_ids: List<Text> = [],
-  page_id: Text?,
-  plan_id: Text?,
-  pledge_id: Text?,
+  payer_id: Id?,
+  credited_ids: List<Id> = [],
+  page_id: Id?,
+  plan_id: Id?,
+  pledge_id: Id?,
 } where refunded <= amount, "more was refunded than was given"
 
 data PlanRow is Json {
-  id: Text,
-  supporter_id: Text,
+  id: Id,
+  supporter_id: Id,
   amount: Amount,
   status: PlanStatus,
-  pledge_id: Text?,
+  pledge_id: Id?,
 }
 
-data PageRow is Json { id: Text, owner_id: Text }
+data PageRow is Json { id: Id, owner_id: Id }
 
 pub fn Giving.supporters(self) -> List<Party> {
   @server.read_all<Supporter>("supporters", row => row.id).map(row => Party {

@@ -116,6 +116,7 @@ test "a gift that makes no sense stops the run" {
     (`"date": "2027-01-05", "amount": -5`, "amount"),
     (`"date": "2027-01-05", "amount": 5.001`, "amount"),
     (`"date": "2027-01-05", "amount": 1e15`, "amount"),
+    (`"date": "2027-01-05", "amount": 5, "donation_id": ""`, "can't be blank"),
     (`"date": "2027-02-30", "amount": 5`, "date"),
     (`"date": "2027-01-05", "amount": 5, "via": "barter"`, "via"),
     (`"date": "2027-01-05", "amount": 5, "refunded": 6`, "more was refunded"),

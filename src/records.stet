@@ -12,6 +12,10 @@ pub type Amount = Money where 0 <= it <= 10_000_000_000
 // service.
 pub type Kind = household | contact | gift | pledge | supporter | donation | plan | page
 
+// A blank id isn't taken for a real one, or all the gifts with a blank donation_id would be one
+// gift.
+pub type Id = Text where not it.is_blank(), "can't be blank"
+
 // An id is only unique among the records of its kind.
 pub data Key { kind: Kind, id: Text }
 

@@ -23,7 +23,7 @@ pub fn doubts(all: Books, requests: [Request]) -> List<Doubt> {
 
 // Older gifts seldom change a letter, and would bury the rest.
 fn is_worth_review(gift: Gift, as_of: time.Date) -> Bool {
-  gift.is_received(as_of) and gift.date.year >= as_of.year - 1
+  gift.is_received(as_of) and gift.entries.any(entry => entry.date.year >= as_of.year - 1)
 }
 
 fn doubtful_gifts(all: Books) -> List<Doubt> {
@@ -31,9 +31,14 @@ fn doubtful_gifts(all: Books) -> List<Doubt> {
   for at, gift in all.gifts {
     if not is_worth_review(gift, all.as_of) { continue }
 
-    if gift.entries.any(entry => entry.amount != gift.entries[0].amount) {
+    // Several copies may be a double import, or separate gifts with a wrong donation_id.
+    if gift.entries.count(entry => entry.copy_of is not none) > 1
+        or gift.entries.any(entry => entry.amount != gift.entries[0].amount) {
       amounts = gift.entries.map(entry => "{entry.key} says {entry.amount}").join(", ")
-      found.push(Doubt { record: gift.key, question: "Is {gift.amount} right? {amounts}." })
+      found.push(Doubt {
+        record: gift.key,
+        question: "Is this one gift of {gift.amount}? {amounts}.",
+      })
     }
 
     credit = all.credits[at]

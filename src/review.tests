@@ -14,7 +14,14 @@ test "a copy with another amount is questioned" {
   expect questions([Entry { ..entry("g1", "2026-03-02", 50, "c1"), copy_of: key("d1") }, online])
     == []
   expect questions([Entry { ..entry("g1", "2026-03-02", 48, "c1"), copy_of: key("d1") }, online])
-    == ["d1: Is 50.00 right? gift:g1 says 48.00, donation:d1 says 50.00."]
+    == ["d1: Is this one gift of 50.00? gift:g1 says 48.00, donation:d1 says 50.00."]
+}
+
+test "several gifts that name one donation are questioned" {
+  expect questions([
+    Entry { ..entry("g1", "2019-03-02", 50, "c1"), copy_of: key("d0") },
+    Entry { ..entry("g2", "2026-03-02", 50, "c1"), copy_of: key("d0") },
+  ]) == ["d0: Is this one gift of 50.00? gift:g1 says 50.00, gift:g2 says 50.00."]
 }
 
 test "a gift that looks like a donation is questioned" {
