@@ -1,6 +1,7 @@
 // A circle is all the records that may reach the same person. It's wider than a household, which
 // gets a gift only on good evidence. Any evidence at all is enough to honor a decline.
 import graph
+import unicode
 import ./directory { Directory, Place }
 import ./ledger { Gift }
 
@@ -34,7 +35,7 @@ pub fn find(donors: Directory, gifts: [Gift]) -> Circles {
     }
   }
 
-  var links = shared_emails(donors) + shared_payers(donors, gifts)
+  var links = shared_emails(donors) + namesakes(donors) + shared_payers(donors, gifts)
   for place, party in donors.parties {
     invariant every done in 0..place { has_links(links, donors, done) }
 
@@ -86,6 +87,27 @@ fn shared_emails(donors: Directory) -> List<(Place, Place)> {
   }
 
   links
+}
+
+// Links the records that have the same name at the same postal address.
+fn namesakes(donors: Directory) -> List<(Place, Place)> {
+  var links = List<(Place, Place)>(), first_seen = Map<(Text, Text), Place>()
+  for place, party in donors.parties {
+    for written in [party.address, donors.parties[donors.homes[place]].address] {
+      (name, address) = (without_punctuation(party.name), without_punctuation(written))
+      if name != "" and address != "" {
+        links.push((place, first_seen.get_or_insert((name, address), place)))
+      }
+    }
+  }
+
+  links
+}
+
+const punctuation = ascii_set(" \t\r\n.,#'")
+
+fn without_punctuation(text: Str) -> Text {
+  unicode.name_key(text).split_in(punctuation).list().join("")
 }
 
 // If each server names a person as the payer of one gift, they're probably the same person.

@@ -47,6 +47,16 @@ test "a decline covers everyone with that email, even where it matches no one ho
   ]) == "c1 c2 s1"
 }
 
+test "a decline covers the same name at the same address, and not a neighbor" {
+  expect closed([
+    Party { ..party("h1"), address: "1 Elm St.\nDover" },
+    Party { ..party("c1", of: "h1"), name: "Ann Lee" },
+    Party { ..party("c2"), name: "Bo Lee", address: "1 Elm St, Dover" },
+    Party { ..party("c3"), name: "Ann Lee" },
+    Party { ..declined(party("s1")), name: "ANN LEE", address: "1 elm st, dover" },
+  ]) == "h1 c1 s1"
+}
+
 test "a decline covers the contact that an import made for the same payer" {
   booked = Entry { ..entry("g1", "2026-01-01", 5, "c1"), copy_of: key("d1") }
   online = entry("d1", "2026-01-01", 5, "s1")
