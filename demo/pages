@@ -1,0 +1,3 @@
+{"next": null, "items": [
+  {"id": "run", "owner_id": "bo"}
+]}
