@@ -14,10 +14,13 @@ pub type Directory {
   pub readonly homes: List<Place>,      // each record's household
   places: Map<Key, Place>,
 } where survivors.size == parties.size and homes.size == parties.size
+  claim every key, place in @places { place < @parties.size and @parties[place].key == key }
 
 // Fails if a record names one that's missing, or if merges go round in a circle. To carry on
 // would risk losing someone's gifts or their decline.
 pub fn Directory.new(take parties: List<Party>) -> Directory {
+  claim if succeeds { result.parties == old parties }
+
   var places = Map<Key, Place>()
   for place, party in parties { places[party.key] = place }
 
@@ -41,6 +44,8 @@ pub fn Directory.new(take parties: List<Party>) -> Directory {
 }
 
 pub fn Directory.place_of(self, key: Key) -> Place {
+  claim result < @parties.size and @parties[result].key == key
+
   @places.get(key) else panic("references are checked before they're followed")
 }
 
